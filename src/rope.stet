@@ -1,12 +1,19 @@
 // A document as a balanced tree. An edit makes a new rope that shares nearly all of the old one,
 // so every state of a long history can be kept at once.
+import splitmix
 
 const max_leaf_size = 32
 
 // A character of the document. Its id stays with it while the text around it changes.
 pub data Cell { char: Char, id: Size }
 
-pub type Rope { pub readonly size: Size, height: Size, pub readonly shape: Shape }
+pub type Rope {
+  pub readonly size: Size,
+  height: Size,
+  // A hash of the ids, by which callers can cache what they work out about a shared subtree.
+  pub readonly fingerprint: u64,
+  pub readonly shape: Shape,
+}
   claim @size == shape_cells(@shape).size
 
 pub type Shape = leaf(List<Cell>) | branch(Frozen<Rope>, Frozen<Rope>)
@@ -20,10 +27,14 @@ spec fn shape_cells(shape: Shape) -> [Cell] {
 
 pub spec fn Rope.cells(self) -> [Cell] { shape_cells(@shape) }
 
+fn combine(first: u64, second: u64) -> u64 { splitmix.mix(first +% splitmix.increment) +% second }
+
 fn leaf(take cells: List<Cell>) -> Frozen<Rope> {
   claim result.cells() == old cells
 
-  Frozen.of(Rope { size: cells.size, height: 0, shape: :leaf(cells) })
+  var fingerprint: u64 = 0
+  for cell in cells { fingerprint = combine(fingerprint, u64(cell.id)) }
+  Frozen.of(Rope { size: cells.size, height: 0, fingerprint, shape: :leaf(cells) })
 }
 
 fn branch(left: Frozen<Rope>, right: Frozen<Rope>) -> Frozen<Rope> {
@@ -32,6 +43,7 @@ fn branch(left: Frozen<Rope>, right: Frozen<Rope>) -> Frozen<Rope> {
   Frozen.of(Rope {
     size: left.size + right.size,
     height: max(left.height, right.height) + 1,
+    fingerprint: combine(left.fingerprint, right.fingerprint),
     shape: :branch(left, right),
   })
 }
