@@ -57,6 +57,16 @@ pub fn Editor.cut(edit self, from: Int, to: Int) -> Text {
   Text.from_chars(state[from..to])
 }
 
+// Inserts the text a keystroke at a time.
+pub fn Editor.type_out(edit self, at: Int, text: Str) {
+  for offset, char in text.char_list() { @insert(at + offset, "{char}") }
+}
+
+// Deletes from..to with the backspace key.
+pub fn Editor.rub_out(edit self, from: Int, to: Int) {
+  for at in reverse from..to { _ = @cut(at, at + 1) }
+}
+
 pub fn Editor.position(self, text: Str) -> Int {
   (before, some(_)) = @text().cut_text(text) else panic("the document has no {text}")
   before.char_count()

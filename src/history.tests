@@ -70,12 +70,14 @@ test "an edit with good checksums is damaged if it doesn't fit" {
   expect history.versions.map(version => version.is_trusted) == [true, true, false, false]
 }
 
-test "a full copy changes only the part that differs" {
+test "a full copy changes only the sentences that differ" {
   var editor = Editor {}
-  editor.append("one two three")
-  editor.full_copy("one 2 three")
+  editor.append("One.A two.Three.")
+  editor.full_copy("One.A 2o.Three.")
+  editor.full_copy(editor.text())
   history = history_of(editor.file())
-  expect history.versions[2].splice == Splice { at: 4, removed: 3, inserted: 1 }
-  expect chars_of(history.removed_cells(2)) == "two".char_list()
-  expect history.inserted_cells(2) == [Cell { char: '2', id: 13 }]
+  expect history.versions[2].splice == Splice { at: 4, removed: 5, inserted: 4 }
+  expect chars_of(history.removed_cells(2)) == "A two".char_list()
+  expect history.inserted_cells(2).map(cell => cell.id) == [16, 17, 18, 19]
+  expect history.versions[3].splice == Splice {}
 }
