@@ -138,3 +138,13 @@ pub fn History.removed_cells(self, index: Size) -> List<Cell> {
   splice = @versions[index].splice
   @versions[@edits[index].parent].document.slice(splice.at, splice.at + splice.removed)
 }
+
+// When a trusted edit was made. The empty document at the start has no time.
+pub fn History.time(self, index: Size) -> Moment {
+  @edits[index].time else panic("a trusted edit has a time")
+}
+
+// When the character with this id was put in.
+pub fn History.time_written(self, id: Size) -> Moment {
+  @time(@versions.partition_point(version => version.next_id <= id))
+}

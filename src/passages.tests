@@ -1,0 +1,138 @@
+import ./editor { Editor }
+import ./samples { born, school, shop, till, wedding }
+import ./undo_file
+
+fn recovered(editor: Editor, min_letters: MinLetters = 80) -> List<Passage> {
+  file = undo_file.parse(editor.file())
+  rebuilt = history.rebuild(file.edits)
+  recover(rebuilt, present.of(rebuilt, file.current), min_letters)
+}
+
+fn Passage.text(self) -> Text { Text.from_chars(@quotation.text) }
+
+fn texts(editor: Editor) -> List<Text> { recovered(editor).map(passage => passage.text()) }
+
+fn only(editor: Editor) -> Passage {
+  [passage] = recovered(editor) else panic("expected one passage in {texts(editor)}")
+  passage
+}
+
+fn time_of_edit(number: Int) -> Moment { Moment.from_seconds(1_577_880_000 + number * 86_400) }
+
+fn editor_with(parts: [Str]) -> Editor {
+  var editor = Editor {}
+  for part in parts { editor.append(part) }
+  editor
+}
+
+test "a page that was moved and later deleted has its first date and its last surroundings" {
+  var editor = editor_with([born, shop, school])
+  editor.delete(shop)
+  editor.append(shop)
+  editor.append(wedding)
+  editor.insert(0, "Memoir\n")
+  editor.delete(shop)
+  passage = only(editor)
+  expect passage.text() == shop.trim() and passage.survivors == []
+  expect passage.first_seen == time_of_edit(2)
+  expect passage.cause == :deleted and passage.ended == time_of_edit(8)
+  expect passage.before == Context { text: (born + school).last_bytes(100), is_cut_off: true }
+  expect passage.after == Context { text: " {wedding}", is_cut_off: false }
+}
+
+test "a page on a branch that was undone is found, even if that branch is the newest" {
+  var editor = editor_with([born, school])
+  editor.go_to(1)
+  editor.append(shop)
+  editor.insert(0, "Memoir\n")
+  editor.go_to(2)
+  passage = only(editor)
+  expect passage.text() == shop.trim()
+  expect passage.cause == :undone and passage.ended == time_of_edit(4)
+}
+
+test "a deletion that was undone loses nothing" {
+  var editor = editor_with([born, shop])
+  editor.delete(shop)
+  editor.go_to(2)
+  expect texts(editor) == []
+}
+
+test "a page that was whittled away comes back once, whole" {
+  var editor = editor_with([born, shop, till])
+  editor.delete(", if I had been good and my hands were clean")
+  editor.insert(0, school)
+  editor.rub_out(editor.position(shop), editor.size())
+  passage = only(editor)
+  expect passage.text() == (shop + till).trim()
+  expect passage.cause == :cut_down and passage.ended == time_of_edit(4)
+}
+
+test "a change of punctuation doesn't end a passage" {
+  var editor = editor_with([born, till, school])
+  at = editor.position(", if")
+  _ = editor.cut(at, at + 1)
+  _ = editor.cut(born.size, editor.position(school))
+  passage = only(editor)
+  expect passage.text() == till.trim() and passage.after.text == " {school}"
+  expect passage.cause == :deleted and passage.ended == time_of_edit(5)
+}
+
+test "the part of a cut that was pasted back is left out" {
+  var editor = editor_with([born, shop + school + till])
+  editor.delete(shop + school + till)
+  editor.insert(0, school)
+  expect texts(editor) == [shop.trim(), till.trim()]
+}
+
+test "a few surviving words don't break up a page, and are pointed out" {
+  var editor = editor_with([born, "{shop}We were happy. {till}"])
+  _ = editor.cut(born.size, editor.size())
+  editor.insert(0, "We were happy. ")
+  passage = only(editor)
+  expect passage.text() == "{shop}We were happy. {till.trim()}"
+  expect passage.survivors == ["We were happy."]
+}
+
+test "a passage has whole words and its own quotation marks" {
+  var editor = editor_with([born, "“{shop.trim()}” ", school])
+  _ = editor.cut(editor.position("y father"), editor.position("ong.”"))
+  expect only(editor).text() == "“{shop.trim()}”"
+}
+
+test "text without spaces isn't widened into the text beside it" {
+  kept = "我出生在一个小镇上那里有一条很长很长的河从我家门前静静地流过"
+  var editor = editor_with([kept, "父亲的店里总有煤油和肥皂的味道", kept])
+  editor.delete("父亲的店里总有煤油和肥皂的味道")
+  expect recovered(editor, 10).map(each => each.text()) == ["父亲的店里总有煤油和肥皂的味道"]
+}
+
+test "a few words that are still there aren't a passage, however low the threshold" {
+  var editor = editor_with([born, "convent school ", school])
+  editor.delete("convent school ")
+  expect recovered(editor, 1) == []
+}
+
+test "text from between damage and the next full copy is never quoted" {
+  var editor = editor_with([born, shop, school])
+  editor.garble()
+  editor.append(till)
+  editor.delete(till)
+  editor.delete(shop)
+  editor.full_copy(editor.text())
+  passage = only(editor)
+  expect passage.text() == shop.trim()
+  expect passage.cause == :damage and passage.ended == time_of_edit(2)
+}
+
+test "a page that's on both sides of damage is shown once, or not at all if it was only moved" {
+  var editor = editor_with([born, shop, school])
+  editor.delete(shop)
+  editor.append(shop)
+  editor.lose()
+  editor.full_copy(editor.text())
+  expect texts(editor) == []
+  editor.delete(shop)
+  passage = only(editor)
+  expect passage.first_seen == time_of_edit(2) and passage.cause == :deleted
+}
