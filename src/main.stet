@@ -2,11 +2,17 @@
 import cli
 import io
 import system
+import ./history
+import ./passages
+import ./present
+import ./report { Damage }
+import ./search { MinLetters }
 import ./undo_file
 
 // Finds passages that were deleted from a document, or left on a branch that was undone.
 data Options {
-  undo_file: cli.File,  // the editor's undo file
+  undo_file: cli.File,           // the editor's undo file
+  min_letters: MinLetters = 80,  // leave out passages that lost fewer letters than this
 }
 
 Options is cli.Cli { undo_file as "UNDO-FILE" }
@@ -19,6 +25,13 @@ fn main() -> u8 {
   options = cli.read<Options>("lost-passages") catch e { return cli.report(e) }
   bytes = io.read(options.undo_file.path()) catch e { return report_error(2, "{e}") }
   file = undo_file.parse(bytes) catch _ { return report_error(2, "that isn't an undo file") }
-  Console.print("Read {(file.edits.size - 1).with_noun("edit", "edits")}.")
-  0
+  rebuilt = history.rebuild(take file.edits)
+  now = present.of(rebuilt, file.current)
+  damage = Damage.of(rebuilt, file.stray_bytes, file.current is none)
+  found = passages.recover(rebuilt, now, options.min_letters)
+  io.with_stdout(add => add(report.write(rebuilt, now, damage, found))) catch e {
+    return report_error(3, "the report is incomplete: {e}")
+  }
+
+  if damage.is_any() { 1 } else { 0 }
 }
