@@ -29,7 +29,7 @@ spec fn state_after(before: [Char]?, change: Change) -> [Char]? {
         none
       }
     }
-    :garbled | :missing(_) => none
+    :garbled(_) | :missing(_) => none
   }
 }
 

@@ -136,3 +136,52 @@ test "a page that's on both sides of damage is shown once, or not at all if it w
   passage = only(editor)
   expect passage.first_seen == time_of_edit(2) and passage.cause == :deleted
 }
+
+test "a cut isn't reported if its paste is garbled, or comes after damage" {
+  var editor = editor_with([born, shop, till, school])
+  editor.delete(shop)
+  editor.delete(till)
+  if each(true, false) {
+    editor.append(shop)
+    editor.garble()
+  } else {
+    editor.append(wedding)
+    editor.lose()
+    editor.append(shop)
+  }
+
+  expect texts(editor) == [till.trim()]
+}
+
+test "a page is found if its deletion is garbled, or comes after damage" {
+  var editor = editor_with(["Mémoire. ", born, "{shop}Café. ", school])
+  is_garbled = each(true, false)
+  if not is_garbled {
+    editor.insert(0, wedding)
+    editor.lose()
+  }
+
+  editor.delete("{shop}Café. ")
+  if is_garbled { editor.garble() }
+  passage = only(editor)
+  expect passage.text() == "{shop}Café." and passage.cause == :damage
+}
+
+test "a page that's moved after damage isn't reported, whichever edit comes first" {
+  var editor = editor_with([born, shop, school, wedding])
+  editor.lose()
+  is_paste_first = each(true, false)
+  if is_paste_first { editor.append(shop) }
+  editor.delete(shop)
+  if not is_paste_first { editor.append(shop) }
+  expect texts(editor) == []
+}
+
+test "damage on an abandoned branch hides nothing on the others" {
+  var editor = editor_with([born, shop])
+  editor.delete(shop)
+  editor.append(shop)
+  editor.garble()
+  editor.go_to(3)
+  expect texts(editor) == [shop.trim()]
+}

@@ -49,6 +49,14 @@ pub fn Phrases.add(edit self, text: [Char]) {
   each_phrase(text, (hash, _) => @counts.increment(hash))
 }
 
+// Takes away one occurrence of each of the text's phrases, where there's one to take.
+pub fn Phrases.remove(edit self, text: [Char]) {
+  each_phrase(text, (hash, _) => {
+    count = @counts.get(hash) else return
+    if count > 1 { @counts[hash] = count - 1 } else { _ = @counts.swap_remove(hash) }
+  })
+}
+
 // Says for each character of the text whether it's a letter in one of these phrases.
 pub fn Phrases.recognize(self, text: [Char]) -> List<Bool> {
   var is_known = List.filled(text.size, false)

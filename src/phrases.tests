@@ -36,3 +36,9 @@ test "every letter of a text is recognized in that text" (text: Text) {
   chars = text.char_list()
   expect of(chars).recognize(chars) == chars.map(char => prose.is_letter(char))
 }
+
+test "a phrase stays until each occurrence has been removed" {
+  var known = phrases_in("We left. It rained. We left.")
+  known.remove("It rained. We left. Unknown.".char_list())
+  expect masked(known, "We left. It rained.") == "## ####. It rained."
+}

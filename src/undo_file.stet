@@ -10,7 +10,7 @@ pub type Change =
   | insertion(at: Size, text: List<Char>)
   | deletion(at: Size, text: List<Char>)
   | full_copy(text: List<Char>)
-  | garbled               // The record's head is intact, but its text isn't.
+  | garbled(Head)         // The record's head is intact, but its text isn't.
   | missing(count: Size)  // This stands for a run of edits of which nothing can be read.
 
 pub data Edit {
@@ -34,17 +34,11 @@ pub data NotAnUndoFile {}
 
 data Header { edit_count: Size, current: Size }
 
-type Kind = insertion | deletion | full_copy
+pub type Kind = insertion | deletion | full_copy
 
-data Head {
-  kind: Kind,
-  number: Size,
-  parent: Size,
-  time: Moment,
-  at: Size,
-  text_size: Size,
-  text_checksum: u32,
-}
+pub data Digest { size: Size, checksum: u32 }
+
+pub data Head { kind: Kind, number: Size, parent: Size, time: Moment, at: Size, text: Digest }
 
 table kind_of(code: u8) -> Kind? {
   'I'  => :insertion
@@ -74,16 +68,18 @@ fn read_head(bytes: [u8]) -> Head? {
     parent: try block.le32(6),
     time: Moment.from_seconds(try block.le32(10)),
     at: try block.le32(14),
-    text_size: try block.le32(18),
-    text_checksum: try block.le32(22),
+    text: Digest { size: try block.le32(18), checksum: try block.le32(22) },
   }
 
   if head.parent < head.number { head } else { none }
 }
 
+// Two texts with the same digest are the same, short of a one-in-four-billion chance.
+pub fn digest(text: [u8]) -> Digest { Digest { size: text.size, checksum: crc.crc32(0, text) } }
+
 fn read_change(head: Head, body: [u8]) -> Change {
-  if body.size != head.text_size or crc.crc32(0, body) != head.text_checksum { return :garbled }
-  text = body.utf8() else return :garbled
+  if digest(body) != head.text { return :garbled(head) }
+  text = body.utf8() else return :garbled(head)
   match head.kind {
     :insertion => :insertion(head.at, text.char_list())
     :deletion => :deletion(head.at, text.char_list())
@@ -114,7 +110,7 @@ pub fn parse(bytes: [u8]) -> UndoFile {
   while not rest.is_empty() {
     if read_head(rest) is some(head) and head.number > last_number(edits) {
       // Stop at the next marker, since damage may have taken bytes out of the text.
-      following = rest[head_size..].first_items(head.text_size)
+      following = rest[head_size..].first_items(head.text.size)
       body = following[..following.find_or_end(marker)]
       add_missing(edit edits, head.number - 1)
       parent = index_of(edits, head.parent)

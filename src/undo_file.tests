@@ -13,6 +13,8 @@ fn sample() -> Editor {
 
 fn changes(file: UndoFile) -> List<Change> { file.edits[1..].map(each => each.change) }
 
+fn head_of(bytes: [u8]) -> Head { read_head(bytes) else panic("the record is intact") }
+
 test "reads each kind of edit, with its parent and its time" {
   file = parse(sample().file())
   expect changes(file) == [
@@ -39,7 +41,12 @@ test "a changed or dropped byte costs only the record that it's in" {
   }
 
   var expected = changes(parse(editor.file()))
-  expected[number - 1] = if at < 30 { :missing(1) } else { :garbled }
+  expected[number - 1] = if at < 30 {
+    :missing(1)
+  } else {
+    :garbled(head_of(editor.records[number]))
+  }
+
   expect changes(parse(damaged.file())) == expected
 }
 
@@ -50,7 +57,7 @@ test "a file that's cut short anywhere keeps its whole records, and ends in dama
   whole = [1, 2, 3, 4].count(n => 20 + editor.records[..n + 1].flatten().size <= size)
   found = changes(parse(bytes[..size]))
   expect found[..whole] == changes(parse(bytes))[..whole]
-  expect found.size > whole and found[whole..].all(change => change is :garbled | :missing(_))
+  expect found.size > whole and found[whole..].all(change => change is :garbled(_) | :missing(_))
 }
 
 test "a damaged header hides only which edit is current" {
@@ -79,7 +86,8 @@ test "a repeated record, an unknown kind and an edit that's its own parent are s
 }
 
 test "text that isn't UTF-8 is garbled, even with a good checksum" {
-  expect changes(parse(header(1, 1) + record('I', 1, 0, 0, [0xc3]))) == [:garbled]
+  bytes = record('I', 1, 0, 0, [0xc3])
+  expect changes(parse(header(1, 1) + bytes)) == [:garbled(head_of(bytes))]
 }
 
 expect parse("") fails NotAnUndoFile {}
