@@ -12,6 +12,7 @@ import ./undo_file
 // Finds passages that were deleted from a document, or left on a branch that was undone.
 data Options {
   undo_file: cli.File,           // the editor's undo file
+  document: cli.File?,           // the document as it is now, in plain text, to compare with
   min_letters: MinLetters = 80,  // leave out passages that lost fewer letters than this
 }
 
@@ -21,12 +22,15 @@ fn report_error(exit_code: u8, message: Str) -> u8 {
   io.report(exit_code, "lost-passages: {system.unquoted_line(message)}")
 }
 
+fn read_document(file: cli.File?) -> Text? { io.read_text((try file).path()) }
+
 fn main() -> u8 {
   options = cli.read<Options>("lost-passages") catch e { return cli.report(e) }
   bytes = io.read(options.undo_file.path()) catch e { return report_error(2, "{e}") }
   file = undo_file.parse(bytes) catch _ { return report_error(2, "that isn't an undo file") }
+  document = read_document(options.document) catch e { return report_error(2, "{e}") }
   rebuilt = history.rebuild(take file.edits)
-  now = present.of(rebuilt, file.current)
+  now = present.of(rebuilt, file.current, document)
   damage = Damage.of(rebuilt, file.stray_bytes, file.current is none)
   found = passages.recover(rebuilt, now, options.min_letters)
   io.with_stdout(add => add(report.write(rebuilt, now, damage, found))) catch e {

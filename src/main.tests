@@ -65,6 +65,7 @@ test "a file whose end is cut off still gives its passages, but doesn't call the
 
       The damage hides what your document says now, so a passage may only have been moved.
       This report goes by the document as it was on 6 January 2020 at 12:00.
+      To be sure, save your document as plain text, and name it after --document.
 
       Found 2 possibly lost passages.
 
@@ -99,6 +100,37 @@ test "each kind of damage is reported, and a full copy makes the report sure aga
   })
 }
 
+test "the document itself settles what a lost end of the file did" with scenarios {
+  var editor = Editor {}
+  for part in [born, shop, school, till] { editor.append(part) }
+  editor.delete(shop)
+  editor.append(shop)
+  editor.lose()
+  editor.delete(till)
+  editor.lose()
+  with_tool(() => {
+    write_file("memoir.undo", editor.file())
+    write_file("memoir.txt", editor.text())
+    result = run_command("memoir.undo --document memoir.txt")
+    expect result.exit_code == 1 and result.stdout.contains("\n\nFound 1 lost passage.\n")
+    expect result.stdout.ends_with("\n\n{till.trim()}\n") and not result.stdout.contains("hides")
+  })
+}
+
+test "finds a page that was removed from the document in another program" with scenarios {
+  var editor = Editor {}
+  editor.append(born + shop + school)
+  with_tool(() => {
+    write_file("memoir.undo", editor.file())
+    write_file("memoir.txt", school + born)
+    result = run_command("memoir.undo --document memoir.txt")
+    expect result.exit_code == 0 and result.stdout.ends_with("\n\n{shop.trim()}\n")
+    expect result.stdout.contains(
+      "Still there when the undo file ends, on 2 January 2020 at 12:00."
+    )
+  })
+}
+
 test "refuses what it can't read" with scenarios {
   with_tool(() => {
     write_file("memoir.txt", "Chapter one")
@@ -106,6 +138,12 @@ test "refuses what it can't read" with scenarios {
       == CommandResult { exit_code: 2, stderr: "lost-passages: that isn't an undo file\n" }
     expect run_command("x")
       == CommandResult { exit_code: 2, stderr: "lost-passages: \"x\": no such file or folder\n" }
+    write_file("memoir.undo", memoir().file())
+    expect run_command("memoir.undo --document memoir.undo") == CommandResult {
+      exit_code: 2,
+      stderr: "lost-passages: \"memoir.undo\": it isn't UTF-8 text\n",
+    }
+
     expect run_command("").exit_code == 2
   })
 }

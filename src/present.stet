@@ -58,12 +58,17 @@ fn apply_hints(edit known: Phrases, history: History, untrusted: [Size]) {
 }
 
 // `stated` is the current edit as the header has it. Without one, the newest is the best guess.
-pub fn of(history: History, stated: Size?) -> Present {
+// If the user gave us the document itself, that settles what it says.
+pub fn of(history: History, stated: Size?, given: Text? = none) -> Present {
   current = stated else (history.edits.size - 1)
   var latest = current, untrusted = List<Size>()
   while not history.versions[latest].is_trusted {
     untrusted.push(latest)
     latest = history.edits[latest].parent
+  }
+
+  if given is some(text) {
+    return Present { current, latest, text, phrases: phrases.of(text.char_list()) }
   }
 
   document = history.versions[latest].document

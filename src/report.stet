@@ -111,7 +111,7 @@ fn add_doubt(edit out: Text, history: History, present: Present) {
     out.add("This report goes by the document as it was on {when(history.time(present.latest))}.\n")
   }
 
-  out.add("\n")
+  out.add("To be sure, save your document as plain text, and name it after --document.\n\n")
 }
 
 fn add_passage(edit out: Text, heading: Str, passage: Passage) {
