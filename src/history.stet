@@ -70,8 +70,6 @@ fn spliced(document: Rope, from: Size, to: Size, text: [Char], next_id: Size) ->
   }
 }
 
-fn is_boundary(char: Char) -> Bool { char == '\n' or prose.is_full_stop(char) }
-
 // Replaces only the sentences from the first difference to the last, so that the rest of the text
 // keeps its ids. Two sentences that merely begin or end alike mustn't share any.
 fn copied(document: Rope, text: [Char], next_id: Size) -> Version {
@@ -80,14 +78,14 @@ fn copied(document: Rope, text: [Char], next_id: Size) -> Version {
   before = chars_of(document.slice(0, document.size))
   if before == text { return spliced(document, 0, 0, [], next_id) }
 
-  head = if before.common_prefix(text).find_last_where(is_boundary) is some(at) {
+  head = if before.common_prefix(text).find_last_where(prose.is_boundary) is some(at) {
     at + 1
   } else {
     0
   }
 
   suffix = before[head..].common_suffix(text[head..])
-  tail = if suffix.find_where(is_boundary) is some(at) { suffix.size - at } else { 0 }
+  tail = if suffix.find_where(prose.is_boundary) is some(at) { suffix.size - at } else { 0 }
   spliced(document, head, before.size - tail, text[head..text.size - tail], next_id)
 }
 

@@ -10,7 +10,7 @@ import ./rope { Cell }
 const max_edits_apart = 8
 
 // The last time that a sentence, or a part of one, was inserted or deleted.
-data Sighting { edit_index: Size, ids: List<Size> }
+data Sighting { edit_index: Size, is_cut: Bool, ids: List<Size> }
 
 type Tracker {
   sightings: Map<Text, Sighting> = Map(),
@@ -21,21 +21,24 @@ type Tracker {
 // One keystroke is typing, and not a move.
 fn is_keystroke(cells: [Cell]) -> Bool { cells.count(cell => prose.is_letter(cell.char)) < 2 }
 
-fn Tracker.is_move(self, earlier: Sighting, edit_index: Size) -> Bool {
-  earlier.ids.size >= phrase_letters
-    or @latest_cut == earlier.edit_index
-    or edit_index - earlier.edit_index <= max_edits_apart
+fn Tracker.is_move(self, earlier: Sighting, later: Sighting) -> Bool {
+  apart = later.edit_index - earlier.edit_index
+  if earlier.ids.size >= phrase_letters or apart == 0 { return true }
+
+  // Typing a word twice doesn't move it.
+  (earlier.is_cut or later.is_cut)
+    and (apart <= max_edits_apart or @latest_cut == earlier.edit_index)
 }
 
-fn Tracker.see(edit self, edit_index: Size, cells: [Cell]) {
+fn Tracker.see(edit self, edit_index: Size, cells: [Cell], is_cut: Bool) {
   for letters in prose.sentences(chars_of(cells)) {
     spelling = prose.spelling(letters)
-    ids = letters.map(letter => cells[letter.at].id)
-    if @sightings.get(spelling) is some(earlier) and @is_move(earlier, edit_index) {
-      for at, id in ids { _ = @same_letters.union(earlier.ids[at], id) }
+    sighting = Sighting { edit_index, is_cut, ids: letters.map(letter => cells[letter.at].id) }
+    if @sightings.get(spelling) is some(earlier) and @is_move(earlier, sighting) {
+      for at, id in sighting.ids { _ = @same_letters.union(earlier.ids[at], id) }
     }
 
-    @sightings[spelling] = Sighting { edit_index, ids }
+    @sightings[spelling] = sighting
   }
 }
 
@@ -45,12 +48,12 @@ pub fn origins(history: History) -> List<Size> {
   for index in 0..history.edits.size {
     removed = history.removed_cells(index)
     if not is_keystroke(removed) {
-      tracker.see(index, removed)
+      tracker.see(index, removed, is_cut: true)
       tracker.latest_cut = index
     }
 
     inserted = history.inserted_cells(index)
-    if not is_keystroke(inserted) { tracker.see(index, inserted) }
+    if not is_keystroke(inserted) { tracker.see(index, inserted, is_cut: false) }
   }
 
   tracker.same_letters.labels(history.id_count())

@@ -60,3 +60,7 @@ test "a letter that's typed again hasn't moved" {
   editor.append("a")
   expect writers(editor) == "24"
 }
+
+test "a word that's typed twice hasn't moved" {
+  expect writers(editor_with("jam ", "Jam")) == "111 222"
+}

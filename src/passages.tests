@@ -94,6 +94,17 @@ test "a few surviving words don't break up a page, and are pointed out" {
   expect passage.survivors == ["We were happy."]
 }
 
+test "a word that was changed in the next sentence isn't part of a passage" {
+  var editor = editor_with([born, shop, school])
+  editor.delete("Lane")
+  editor.insert(editor.position(". My"), "Road")
+  editor.delete("At five")
+  editor.delete(shop)
+  passage = only(editor)
+  expect passage.text() == shop.trim()
+  expect passage.cause == :deleted and passage.ended == time_of_edit(7)
+}
+
 test "a passage has whole words and its own quotation marks" {
   var editor = editor_with([born, "“{shop.trim()}” ", school])
   _ = editor.cut(editor.position("y father"), editor.position("ong.”"))

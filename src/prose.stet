@@ -13,6 +13,9 @@ pub fn is_letter(char: Char) -> Bool { unicode.is_letter(char) or unicode.is_dig
 
 pub fn is_full_stop(char: Char) -> Bool { char is '.' | '!' | '?' | '…' | '。' | '！' | '？' }
 
+// Where a sentence or a line ends.
+pub fn is_boundary(char: Char) -> Bool { char == '\n' or is_full_stop(char) }
+
 // One line break doesn't end a sentence, since paragraphs may be wrapped. A blank line does.
 fn ends_sentence(text: [Char], at: Size) -> Bool {
   if text[at] != '\n' { return is_full_stop(text[at]) }
