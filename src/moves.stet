@@ -2,6 +2,7 @@
 // this joins the ids of the letters that went to the ids of those that came.
 import graph
 import ./history { History, chars_of }
+import ./phrases
 import ./prose { phrase_letters }
 import ./rope { Cell }
 
@@ -42,6 +43,14 @@ fn Tracker.see(edit self, edit_index: Size, cells: [Cell], is_cut: Bool) {
   }
 }
 
+// A full copy can stand for many edits, as it does after damage, so its sentences may have been
+// polished as well as moved.
+fn Tracker.see_replacement(edit self, removed: [Cell], inserted: [Cell]) {
+  phrases.match_letters(chars_of(removed), chars_of(inserted), (went, came) => {
+    _ = @same_letters.union(removed[went].id, inserted[came].id)
+  })
+}
+
 // For each id, returns the id that the character had when it was first written.
 pub fn origins(history: History) -> List<Size> {
   var tracker = Tracker {}
@@ -54,6 +63,9 @@ pub fn origins(history: History) -> List<Size> {
 
     inserted = history.inserted_cells(index)
     if not is_keystroke(inserted) { tracker.see(index, inserted, is_cut: false) }
+    if not removed.is_empty() and not inserted.is_empty() {
+      tracker.see_replacement(removed, inserted)
+    }
   }
 
   tracker.same_letters.labels(history.id_count())

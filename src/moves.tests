@@ -45,6 +45,12 @@ test "follows one sentence out of several, and a move inside a full copy" {
   expect writers(editor) == "1111. 222."
 }
 
+test "follows the unchanged phrases of a sentence that a full copy moved and polished" {
+  var editor = editor_with("We sold paraffin by the gallon then. ", "Jam.")
+  editor.full_copy("Jam. We sold paraffin, by the gallon once.")
+  expect writers(editor) == "222. 11 1111 11111111, 11 111 111111 3333."
+}
+
 test "much later, only a long stretch or the latest cut counts as moved" {
   long = "We sold paraffin by the gallon."
   var editor = editor_with("Tea. Jam. ", long)

@@ -68,3 +68,21 @@ pub fn Phrases.recognize(self, text: [Char]) -> List<Bool> {
 
   is_known
 }
+
+// Calls `pair` with the two positions of each letter in a long phrase that both texts have.
+pub fn match_letters(first: [Char], second: [Char], pair: fn(Size, Size)) {
+  var starts = Map<u64, Size>()
+  each_phrase(first, (hash, letters) => {
+    if letters.size == phrase_letters { starts[hash] = letters[0].at }
+  })
+
+  each_phrase(second, (hash, letters) => {
+    var at = starts.get(hash) else return
+    for letter in letters {
+      // Only a clash of hashes could leave `first` short of letters.
+      at += first[at..].find_where(prose.is_letter) else return
+      pair(at, letter.at)
+      at += 1
+    }
+  })
+}
