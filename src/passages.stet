@@ -1,11 +1,12 @@
 // Turns what the search finds into passages, each a quotation from one state with its dates.
+import ./edges
 import ./endings { Cause, Timeline }
 import ./history { History, chars_of, state }
 import ./present { Present }
-import ./prose { phrase_letters }
-import ./rope { Cell, Rope }
+import ./prose
+import ./rope { Cell }
 import ./search { Find, MinLetters }
-import ./stretches { Fates, Stretch }
+import ./stretches { Fates }
 
 const context_chars = 100
 
@@ -39,60 +40,6 @@ fn quote(history: History, version: Size, from: Size, to: Size) -> Quotation {
   Quotation { version, from, text: chars_of(history.versions[version].document.slice(from, to)) }
 }
 
-// The characters just outside a range, nearest first, and then a line break to stop any search.
-fn chars_before(document: Rope, at: Size) -> List<Char> {
-  chars_of(document.slice(max(at - phrase_letters, 0), at)).reversed() + ['\n']
-}
-
-fn chars_after(document: Rope, at: Size) -> List<Char> {
-  chars_of(document.slice(at, min(at + phrase_letters, document.size))) + ['\n']
-}
-
-// `inward` runs from one end of a stretch into it, and `outward` from there away from it. If the
-// stretch ends in a few words of a sentence that goes on outside it, returns how much to drop.
-fn scrap_size(inward: [Char], outward: [Char]) -> Size {
-  beyond =
-    outward.first_where(char => prose.is_letter(char) or prose.is_boundary(char)) else return 0
-  stop = inward.find_where(prose.is_full_stop) else return 0
-  if prose.is_boundary(beyond) or inward[..stop].count(prose.is_letter) >= phrase_letters {
-    return 0
-  }
-
-  stop + (inward[stop..].find_where(prose.is_letter) else panic("a stretch ends with a letter"))
-}
-
-// Returns the range from a stretch's first letter to its last, less any scraps. A word that was
-// changed in the next sentence is lost too, but it's no part of the passage.
-fn narrow(document: Rope, stretch: Stretch) -> (Size, Size) {
-  chars = chars_of(document.slice(stretch.from, stretch.to))
-  size = 1 + (chars.find_last_where(prose.is_letter) else panic("a stretch has letters"))
-  (from, to) = (stretch.from, stretch.from + size)
-
-  // What's left has to be mostly lost, even if both scraps were wholly so.
-  if stretch.score <= 2 * phrase_letters { return (from, to) }
-  (
-    from + scrap_size(chars[..size], chars_before(document, from)),
-    to - scrap_size(chars[..size].reversed(), chars_after(document, to)),
-  )
-}
-
-// Widens a range of letters to whole words, with their quotation marks and full stops. A "word"
-// that runs on for a phrase or more is left cut, since some languages have no spaces.
-fn widen(document: Rope, from: Size, to: Size) -> (Size, Size) {
-  before = chars_before(document, from)
-  lead = before.find_where(char => char.is_space() or prose.is_full_stop(char))
-    else panic("it ends with a line break")
-  after = chars_after(document, to)
-  letters =
-    after.find_where(char => not prose.is_letter(char)) else panic("it ends with a line break")
-  marks = after[letters..].find_where(char => char.is_space() or prose.is_letter(char))
-    else panic("it ends with a line break")
-  (
-    if lead < phrase_letters { from - lead } else { from },
-    if letters < phrase_letters { to + letters + marks } else { to },
-  )
-}
-
 fn text_of(cells: [Cell]) -> Text { Text.from_chars(chars_of(cells)) }
 
 // Returns each run of two or more whole words that are in the document now.
@@ -100,8 +47,7 @@ fn survivors(cells: [Cell], fates: Fates) -> List<Text> {
   words = cells
     .split_where(cell => cell.char.is_space())
     .filter(word => word.any(cell => prose.is_letter(cell.char)))
-  runs =
-    words.split_where(word => word.any(cell => fates.of(cell) == :shown or fates.of(cell) == :lost))
+  runs = words.split_where(word => word.any(cell => fates.of(cell) is some(:shown | :lost)))
   runs.filter(run => run.size >= 2).map(run => run.map(word => text_of(word)).join(" "))
 }
 
@@ -109,15 +55,15 @@ fn describe(history: History, timeline: Timeline, fates: Fates, find: Find) -> P
   claim is_word_for_word(history, result.quotation)
 
   document = history.versions[find.version].document.value
-  (start, end) = narrow(document, find.stretch)
-  (from, to) = widen(document, start, end)
+  (start, end) = edges.letters_of(document, find.stretch, fates)
+  (from, to) = edges.widen(document, start, end)
   cells = document.slice(start, end)
   origins = cells.filter(cell => fates.of(cell) == :shown).map(cell => fates.origin(cell))
 
   // The surroundings are the last that it had, as those are the likeliest to be there still.
   ending = timeline.follow(find.version, start, end)
   around = history.versions[ending.version].document.value
-  (last_from, last_to) = widen(around, ending.from, ending.to)
+  (last_from, last_to) = edges.widen(around, ending.from, ending.to)
   (near, far) = (max(last_from - context_chars, 0), min(last_to + context_chars, around.size))
   Passage {
     quotation: quote(history, find.version, from, to),

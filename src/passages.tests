@@ -105,6 +105,17 @@ test "a word that was changed in the next sentence isn't part of a passage" {
   expect passage.cause == :deleted and passage.ended == time_of_edit(7)
 }
 
+test "a common phrase near either end doesn't clip a page" {
+  common = "on the last Saturday of the month"
+  page = "Once, {common}, I helped. {shop}He locked up {common} at ten."
+  var editor = editor_with([born, "We danced {common} too. "])
+  start = editor.size()
+  if each(true, false) { editor.append(page) } else { editor.type_out(start, page) }
+  if each(true, false) { editor.delete(page) } else { editor.rub_out(start, editor.size()) }
+  passage = only(editor)
+  expect passage.text() == page and passage.survivors == ["{common},", common]
+}
+
 test "a passage has whole words and its own quotation marks" {
   var editor = editor_with([born, "“{shop.trim()}” ", school])
   _ = editor.cut(editor.position("y father"), editor.position("ong.”"))

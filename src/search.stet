@@ -64,11 +64,14 @@ fn Search.recognize(
   has_settled
 }
 
-// Deleting only spaces or punctuation can't make a stretch fuller. If such a version were a lead,
-// a page that was backspaced away would come back without its last full stop.
-fn may_add_anything(history: History, index: Size) -> Bool {
-  history.versions[index].splice.inserted > 0
-    or history.removed_cells(index).any(cell => prose.is_letter(cell.char))
+// Whether an edit may have made this stretch fuller. A deletion can only do that by taking letters
+// out of the middle. Any other would win a tie as the later version, and a page that was
+// backspaced away would come back without its last words or its full stop.
+fn may_have_grown(history: History, find: Find) -> Bool {
+  splice = history.versions[find.version].splice
+  if splice.inserted > 0 { return true }
+  find.stretch.from < splice.at < find.stretch.to
+    and history.removed_cells(find.version).any(cell => prose.is_letter(cell.char))
 }
 
 // `present` has the phrases of the document as it is now, and `latest` is the nearest version to
@@ -81,10 +84,10 @@ pub fn run(history: History, latest: Size, present: Phrases, min_letters: MinLet
   // Every stretch of every state was put in its shape by some edit, so only look where edits were.
   var queue = Heap<Lead>()
   for index, version in history.versions {
-    if not may_add_anything(history, index) { continue }
     splice = version.splice
+    if splice.removed + splice.inserted == 0 { continue }
     for lead in search.leads(index, splice.at, splice.at + splice.inserted) {
-      queue.push(lead, is_better)
+      if may_have_grown(history, lead.find) { queue.push(lead, is_better) }
     }
   }
 

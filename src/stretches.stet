@@ -6,7 +6,7 @@
 import ./prose
 import ./rope { Cell, Rope }
 
-const max_fall = 40
+pub const max_fall = 40
 
 // Smaller subtrees are quicker to count again than to look up.
 const min_cached_size = 128
@@ -146,11 +146,22 @@ fn Fates.walk(edit self, part: Rope, skip: Size, direction: Direction, edit tall
   }
 }
 
-// Finds the best end from `at` on, and then the best start for that end. Its score may be 0.
+fn Fates.tally_from(edit self, document: Rope, at: Size, direction: Direction) -> Tally {
+  var tally = Tally {}
+  _ = @walk(
+    document,
+    if direction is :forward { at } else { document.size - at },
+    direction,
+    edit tally,
+  )
+  tally
+}
+
+// Finds the best end from `at` on, the best start for that end, and then the best end for that
+// start, which may be before `at`. The score may be 0.
 pub fn Fates.stretch_at(edit self, document: Rope, at: Size) -> Stretch {
-  var ahead = Tally {}, behind = Tally {}
-  _ = @walk(document, at, :forward, edit ahead)
-  to = at + ahead.high_at
-  _ = @walk(document, document.size - to, :backward, edit behind)
-  Stretch { from: to - behind.high_at, to, score: behind.high }
+  end = at + @tally_from(document, at, :forward).high_at
+  from = end - @tally_from(document, end, :backward).high_at
+  best = @tally_from(document, from, :forward)
+  Stretch { from, to: from + best.high_at, score: best.high }
 }

@@ -37,6 +37,7 @@ test "a stretch reaches across 39 surviving letters, but not 40" {
 
 test "a stretch leaves out a stray word, and polished text has only single words" {
   expect stretch_in("xx kkkk xxxxxx kkk x", 0) == Stretch { from: 8, to: 14, score: 6 }
+  expect stretch_in("xx kkkk xxxxxx kkk x", 19) == Stretch { from: 8, to: 14, score: 6 }
   expect stretch_in("xxxx kkkk kkkk kkkk ".repeat(50), 500).score == 4
 }
 
@@ -50,9 +51,10 @@ test "strides and the cache give the same answers as counting every letter" (see
   var fates = copy start, model = copy picture.bytes
   for _ in 0..12 {
     at = rng.below(model.size)
-    to = at + plain_reach(model[at..]).0
-    (size, score) = plain_reach(model[..to].reversed())
-    expect fates.stretch_at(document.value, at) == Stretch { from: to - size, to, score }
+    end = at + plain_reach(model[at..]).0
+    from = end - plain_reach(model[..end].reversed()).0
+    (size, score) = plain_reach(model[from..])
+    expect fates.stretch_at(document.value, at) == Stretch { from, to: from + size, score }
     if rng.below(3) == 0 and fates.settle(document.slice(at, at + 1)[0], :shown) { model[at] = 'k' }
   }
 }
