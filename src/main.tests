@@ -147,3 +147,20 @@ test "refuses what it can't read" with scenarios {
     expect run_command("").exit_code == 2
   })
 }
+
+test "wherever the file is cut off, that's reported, and a page that can be read is printed"
+    with scenarios {
+  editor = memoir()
+  bytes = editor.file()
+  page_deleted = 20 + editor.records[..6].flatten().size
+  with_tool(() => {
+    for size in 8..bytes.size {
+      write_file("memoir.undo", bytes[..size])
+      result = run_command("memoir.undo")
+      expect result.exit_code == 1 and result.stdout.starts_with("The undo file is damaged.\n")
+
+      // The head of the deletion's record is enough to tell what it took.
+      expect result.stdout.contains("\n{shop.trim()}\n") == (size >= page_deleted - shop.size)
+    }
+  })
+}

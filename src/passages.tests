@@ -1,3 +1,4 @@
+import random
 import ./editor { Editor }
 import ./samples { born, school, shop, till, wedding }
 import ./undo_file
@@ -206,4 +207,47 @@ test "damage on an abandoned branch hides nothing on the others" {
   editor.garble()
   editor.go_to(3)
   expect texts(editor) == [shop.trim()]
+}
+
+// The states that a careful reader of this editor's file could rebuild, if these edits are spoiled.
+fn knowable_states(editor: Editor, spoiled: [Int]) -> List<Text> {
+  var is_known: List<Bool> = [true], known = List<Text>()
+  for number in 1..editor.states.size {
+    is_copy = editor.records[number][1] == 'C'
+    is_known.push(not spoiled.has(number) and (is_copy or is_known[editor.parents[number]]))
+    if is_known[number] { known.push(Text.from_chars(editor.states[number])) }
+  }
+
+  known
+}
+
+test "whatever is edited and damaged, each passage stood in a state that can be trusted" (
+  seed: u32,
+) {
+  var rng = random.new(seed), editor = Editor {}, clipboard = ""
+  pieces = [born, school, shop, till, wedding, "\n\n", "“Oui, café!” ", "no"]
+  for _ in 0..rng.below(30) {
+    at = rng.between(0, editor.size())
+    match rng.below(8) {
+      0 | 1 | 2 => editor.insert(at, pieces[rng.below(pieces.size)])
+      3 | 4 => clipboard = editor.cut(at, rng.between(at, editor.size()))
+      5 => editor.insert(at, clipboard)
+      6 => editor.full_copy(editor.text())
+      else => editor.go_to(rng.below(editor.states.size))
+    }
+  }
+
+  var damaged = copy editor, spoiled = List<Int>()
+  for number in 1..editor.records.size {
+    if rng.below(12) > 0 { continue }
+    edit bytes = damaged.records[number]
+    bytes[rng.below(bytes.size)] ^= u8(rng.between(1, 255))
+    spoiled.push(number)
+  }
+
+  states = knowable_states(editor, spoiled)
+  for passage in recovered(damaged, [1, 20, 80][rng.below(3)]) {
+    expect states.any(text => text.contains(passage.text()))
+    if spoiled.is_empty() { expect not editor.text().contains(passage.text()) }
+  }
 }
