@@ -12,6 +12,7 @@ import ./undo_file
 // Finds passages that were deleted from a document, or left on a branch that was undone.
 data Options {
   undo_file: cli.File,           // the editor's undo file
+  about: Text = "",              // show only passages that have all of these words
   document: cli.File?,           // the document as it is now, in plain text, to compare with
   min_letters: MinLetters = 80,  // leave out passages that lost fewer letters than this
 }
@@ -33,7 +34,8 @@ fn main() -> u8 {
   now = present.of(rebuilt, file.current, document)
   damage = Damage.of(rebuilt, file.stray_bytes, file.current is none)
   found = passages.recover(rebuilt, now, options.min_letters)
-  io.with_stdout(add => add(report.write(rebuilt, now, damage, found))) catch e {
+    .filter(passage => passage.mentions(options.about))
+  io.with_stdout(add => add(report.write(rebuilt, now, damage, found, options.about))) catch e {
     return report_error(3, "the report is incomplete: {e}")
   }
 

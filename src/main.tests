@@ -52,6 +52,17 @@ test "a passage has to have lost as many letters as --min-letters" with scenario
   })
 }
 
+test "--about keeps the passages that have all of its words" with scenarios {
+  with_tool(() => {
+    write_file("memoir.undo", memoir().file())
+    stdout = run_command("memoir.undo --about 'SHOP father'").stdout
+    expect stdout.starts_with("Found 1 lost passage about \"SHOP father\".\n")
+    expect stdout.ends_with("\n{shop.trim()}\n")
+    expect run_command("memoir.undo --about 'shop bell'")
+      == CommandResult { stdout: "Found no lost passages about \"shop bell\".\n" }
+  })
+}
+
 test "a file whose end is cut off still gives its passages, but doesn't call them lost"
     with scenarios {
   with_tool(() => {

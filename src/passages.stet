@@ -1,4 +1,5 @@
 // Turns what the search finds into passages, each a quotation from one state with its dates.
+import unicode
 import ./edges
 import ./endings { Cause, Timeline }
 import ./history { History, chars_of, state }
@@ -24,6 +25,12 @@ pub data Passage {
   after: Context,
   // Short runs of words inside the passage that aren't lost.
   survivors: List<Text>,
+}
+
+// Whether the passage has each of these words, in any case, even as part of a longer word.
+pub fn Passage.mentions(self, words: Str) -> Bool {
+  text = unicode.fold_full(Text.from_chars(@quotation.text))
+  unicode.words(words).all(word => text.contains(unicode.fold_full(word)))
 }
 
 pub spec fn is_word_for_word(history: History, quotation: Quotation) -> Bool {

@@ -129,15 +129,22 @@ fn add_passage(edit out: Text, heading: Str, passage: Passage) {
   out.add("\n{text}\n")
 }
 
-pub fn write(history: History, present: Present, damage: Damage, found: [Passage]) -> Text {
+pub fn write(
+  history: History,
+  present: Present,
+  damage: Damage,
+  found: [Passage],
+  about: Str,
+) -> Text {
   var out = ""
   add_damage(edit out, damage)
   add_doubt(edit out, history, present)
   label = if present.text is none { "possibly lost" } else { "lost" }
+  subject = if about.is_blank() { "" } else { " about \"{on_one_line(unicode.words(about))}\"" }
   if found.is_empty() {
-    out.add("Found no {label} passages.\n")
+    out.add("Found no {label} passages{subject}.\n")
   } else {
-    out.add("Found {found.size.with_noun("{label} passage", "{label} passages")}.\n")
+    out.add("Found {found.size.with_noun("{label} passage", "{label} passages")}{subject}.\n")
   }
 
   for index, passage in found {
