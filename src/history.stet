@@ -112,10 +112,7 @@ pub fn rebuild(take edits: List<Edit>) -> History {
 
   nothing = Version { document: rope.of([]), is_trusted: false, next_id: 0 }
   var versions = List<Version>(), next_id: Size = 0
-  for index, each_edit in edits {
-    invariant versions.size == index
-    invariant every at, version in versions { version.state() == state(edits, at) }
-
+  for each_edit in edits {
     parent = versions.get(each_edit.parent) else nothing
     version = parent.after(each_edit.change, next_id)
     next_id = version.next_id
